@@ -1,0 +1,15 @@
+# Notes
+
+## Open questions about the spec
+- **Which totals does a write preserve?** A private copy needs a frame, so the host's frames in use can't stay the same. We take it to mean the page totals: every guest keeps its page count, and the host's frames rise by one, or by none if the writer was the last page on its shared frame.
+- **Is a frame with one page left still shared?** The spec frees a frame only when it has no pages, so we say yes. The page counts as merged, and the frame counts once, until the page is written, ballooned or merged elsewhere.
+- **What if both pages of a merge are already on different shared frames?** Only the second page moves, onto the first one's frame. Moving the other pages of its old frame too would report a saving that the host may not have made.
+- **Which guest pays for a shared frame?** None of them. It's charged once, to the host. A guest's report gives its backed pages, which it alone costs, and its merged pages.
+
+## Rules that must always hold
+1. The host frames in use equal the pages backed alone plus the distinct shared frames, so a shared frame is charged once.
+2. A shared frame's reference count equals the number of pages that point at it. A frame with no pages is freed, and no page points at a freed frame.
+3. A ballooned page holds no frame.
+4. No merge, write or balloon event changes a guest's total page count, and each of its pages is counted once: as backed, ballooned or merged.
+5. An event changes only the pages that it names, and a refused event changes nothing.
+6. After a write, the writer has a frame of its own.
