@@ -1,0 +1,76 @@
+// The state of each of one guest's pages, and how many pages are in each state.
+import maps
+
+pub type PageState =
+  | backed     // on a host frame of its own
+  | ballooned  // handed back to the host, and on no frame
+
+// The pages that aren't backed, by number. Leaving the rest out means that a guest's size costs no
+// memory.
+type Exceptions = Map<Int, PageState>
+
+pub type PageTable {
+  pub readonly page_count: Size,
+  pub readonly backed: Size,
+  pub readonly ballooned: Size = 0,
+  exceptions: Exceptions = Map(),
+}
+  claim every number, state in @exceptions { 0 <= number < @page_count and state is not :backed }
+  claim @ballooned == maps.count(@exceptions, state => state is :ballooned)
+  // The counts are what a visit to every page would find.
+  claim @backed == range_list(0, @page_count).count(n => state_in(@exceptions, n) is :backed)
+  claim @ballooned == range_list(0, @page_count).count(n => state_in(@exceptions, n) is :ballooned)
+  claim @backed + @ballooned == @page_count
+
+fn state_in(exceptions: Exceptions, number: Int) -> PageState {
+  exceptions.get(number) else :backed
+}
+
+// Returns a table in which every page is backed.
+pub fn PageTable.new(page_count: Size) -> PageTable { PageTable { page_count, backed: page_count } }
+
+// Returns none if the guest has no page with this number.
+pub fn PageTable.state(self, number: Int) -> PageState? {
+  if not 0 <= number < @page_count { return none }
+  state_in(@exceptions, number)
+}
+
+pub fn PageTable.set(edit self, number: Int, state: PageState) {
+  require 0 <= number < @page_count
+  claim @page_count == old @page_count
+  claim @state(number) == state
+  claim every other: Int { other == number or @state(other) == (old self).state(other) }
+
+  match state_in(@exceptions, number) {
+    :backed => @backed -= 1
+    :ballooned => @ballooned -= 1
+  }
+
+  match state {
+    :backed => @backed += 1
+    :ballooned => @ballooned += 1
+  }
+
+  if state is :backed { _ = @exceptions.swap_remove(number) } else { @exceptions[number] = state }
+  proof recount(old @exceptions, @exceptions, @page_count, number, each => each is :backed)
+  proof recount(old @exceptions, @exceptions, @page_count, number, each => each is :ballooned)
+}
+
+// If only one page changes, a count over all the pages changes by that page alone.
+proof fn recount(
+  before: Exceptions,
+  after: Exceptions,
+  page_count: Int,
+  changed: Int,
+  test: fn(PageState) -> Bool,
+) {
+  spec numbers = range_list(0, page_count)
+
+  require 0 <= changed < page_count
+  require every n: Int { n == changed or state_in(after, n) == state_in(before, n) }
+
+  claim numbers.count(n => test(state_in(after, n))) - Int(test(state_in(after, changed)))
+    == numbers.count(n => test(state_in(before, n))) - Int(test(state_in(before, changed)))
+
+  count_differs_at(numbers, changed, n => test(state_in(after, n)), n => test(state_in(before, n)))
+}
