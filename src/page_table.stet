@@ -1,59 +1,62 @@
 // The state of each of one guest's pages, and how many pages are in each state.
-import maps
 
 pub type PageState =
   | backed     // on a host frame of its own
   | ballooned  // handed back to the host, and on no frame
 
+// How many pages are in each state, in one guest or across the host.
+pub data PageCounts { total: Size = 0, backed: Size = 0, ballooned: Size = 0 }
+
+pub fn PageCounts.move_page(edit self, from: PageState, to: PageState) {
+  match from {
+    :backed => @backed -= 1
+    :ballooned => @ballooned -= 1
+  }
+
+  match to {
+    :backed => @backed += 1
+    :ballooned => @ballooned += 1
+  }
+}
+
 // The pages that aren't backed, by number. Leaving the rest out means that a guest's size costs no
 // memory.
 type Exceptions = Map<Int, PageState>
 
-pub type PageTable {
-  pub readonly page_count: Size,
-  pub readonly backed: Size,
-  pub readonly ballooned: Size = 0,
-  exceptions: Exceptions = Map(),
-}
-  claim every number, state in @exceptions { 0 <= number < @page_count and state is not :backed }
-  claim @ballooned == maps.count(@exceptions, state => state is :ballooned)
+pub type PageTable { pub readonly counts: PageCounts, exceptions: Exceptions = Map() }
+  claim every number, state in @exceptions { 0 <= number < @counts.total and state is not :backed }
   // The counts are what a visit to every page would find.
-  claim @backed == range_list(0, @page_count).count(n => state_in(@exceptions, n) is :backed)
-  claim @ballooned == range_list(0, @page_count).count(n => state_in(@exceptions, n) is :ballooned)
-  claim @backed + @ballooned == @page_count
+  claim @counts.backed
+    == range_list(0, @counts.total).count(n => state_in(@exceptions, n) is :backed)
+  claim @counts.ballooned
+    == range_list(0, @counts.total).count(n => state_in(@exceptions, n) is :ballooned)
+  claim @counts.backed + @counts.ballooned == @counts.total
 
 fn state_in(exceptions: Exceptions, number: Int) -> PageState {
   exceptions.get(number) else :backed
 }
 
 // Returns a table in which every page is backed.
-pub fn PageTable.new(page_count: Size) -> PageTable { PageTable { page_count, backed: page_count } }
+pub fn PageTable.new(page_count: Size) -> PageTable {
+  PageTable { counts: PageCounts { total: page_count, backed: page_count } }
+}
 
 // Returns none if the guest has no page with this number.
 pub fn PageTable.state(self, number: Int) -> PageState? {
-  if not 0 <= number < @page_count { return none }
+  if not 0 <= number < @counts.total { return none }
   state_in(@exceptions, number)
 }
 
 pub fn PageTable.set(edit self, number: Int, state: PageState) {
-  require 0 <= number < @page_count
-  claim @page_count == old @page_count
+  require 0 <= number < @counts.total
+  claim @counts.total == old @counts.total
   claim @state(number) == state
   claim every other: Int { other == number or @state(other) == (old self).state(other) }
 
-  match state_in(@exceptions, number) {
-    :backed => @backed -= 1
-    :ballooned => @ballooned -= 1
-  }
-
-  match state {
-    :backed => @backed += 1
-    :ballooned => @ballooned += 1
-  }
-
+  @counts.move_page(from: state_in(@exceptions, number), to: state)
   if state is :backed { _ = @exceptions.swap_remove(number) } else { @exceptions[number] = state }
-  proof recount(old @exceptions, @exceptions, @page_count, number, each => each is :backed)
-  proof recount(old @exceptions, @exceptions, @page_count, number, each => each is :ballooned)
+  proof recount(old @exceptions, @exceptions, @counts.total, number, each => each is :backed)
+  proof recount(old @exceptions, @exceptions, @counts.total, number, each => each is :ballooned)
 }
 
 // If only one page changes, a count over all the pages changes by that page alone.

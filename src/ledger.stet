@@ -1,0 +1,115 @@
+// A ledger of every guest-physical page on one host, and of the host frames that they use.
+import maps
+import ./page_table { PageTable }
+
+pub type PageState = page_table.PageState
+pub type PageCounts = page_table.PageCounts
+
+// A guest's pages are numbered from 0.
+pub data Page { guest: Text, number: Int }
+
+// Why an event was refused. A refused event changes nothing.
+pub type Refusal =
+  | guest_exists(Text)
+  | too_many_pages
+  | no_such_guest(Text)
+  | no_such_page(Page)
+  | is_ballooned(Page)
+  | not_ballooned(Page)
+
+pub type Ledger {
+  // In the order in which they were added.
+  pub readonly guests: Map<Text, PageTable> = Map(),
+  // The pages of all the guests together.
+  pub readonly counts: PageCounts = PageCounts {},
+}
+  claim @counts.total == maps.sum(@guests, guest => guest.counts.total)
+  claim @counts.backed == maps.sum(@guests, guest => guest.counts.backed)
+  claim @counts.ballooned == maps.sum(@guests, guest => guest.counts.ballooned)
+  claim @counts.backed + @counts.ballooned == @counts.total
+
+pub fn Ledger.new() -> Ledger {
+  claim result.guests.is_empty()
+
+  Ledger {}
+}
+
+pub fn Ledger.frames_in_use(self) -> Int { @counts.backed }
+
+// Returns none if there's no such guest, or it has no such page.
+pub fn Ledger.state(self, page: Page) -> PageState? {
+  guest = try @guests.get(page.guest)
+  guest.state(page.number)
+}
+
+// Returns none if there's no such guest.
+pub fn Ledger.page_count(self, guest: Text) -> Size? { @guests.get(guest)?.counts.total }
+
+// True if the two ledgers have the same guests, each with the same number of pages.
+pub spec fn same_page_counts(a: Ledger, b: Ledger) -> Bool {
+  every guest: Text { a.page_count(guest) == b.page_count(guest) }
+}
+
+// Adds a guest whose pages are all backed.
+pub fn Ledger.add_guest(edit self, name: Text, page_count: Size) fails Refusal {
+  claim fails == (old @guests.has(name) or old @counts.total + page_count > Size.largest())
+  claim if fails { identical(self, old self) }
+  claim if succeeds {
+    @page_count(name) == page_count and @guests[name].counts.backed == page_count
+  }
+
+  claim every other: Text {
+    other == name or identical(@guests.get(other), (old @guests).get(other))
+  }
+
+  if @guests.has(name) { fail :guest_exists(name) }
+  @counts.total = Size.of(@counts.total + page_count) else fail :too_many_pages
+  @counts.backed += page_count
+  @guests[name] = PageTable.new(page_count)
+}
+
+// Records that the balloon took a page, which gives up its frame.
+pub fn Ledger.inflate(edit self, page: Page) fails Refusal {
+  claim fails == ((old self).state(page) is none | some(:ballooned))
+  claim if fails { identical(self, old self) } else { @state(page) == :ballooned }
+  claim every other: Page { other == page or @state(other) == (old self).state(other) }
+  claim same_page_counts(self, old self)
+  claim if succeeds { @frames_in_use() == (old self).frames_in_use() - 1 }
+
+  _ = @resident_state(page)
+  @set_state(page, :ballooned)
+}
+
+// Records that the balloon gave a page back, which gets a frame of its own.
+pub fn Ledger.deflate(edit self, page: Page) fails Refusal {
+  claim succeeds == ((old self).state(page) == :ballooned)
+  claim if fails { identical(self, old self) } else { @state(page) == :backed }
+  claim every other: Page { other == page or @state(other) == (old self).state(other) }
+  claim same_page_counts(self, old self)
+  claim if succeeds { @frames_in_use() == (old self).frames_in_use() + 1 }
+
+  if @existing_state(page) is not :ballooned { fail :not_ballooned(page) }
+  @set_state(page, :backed)
+}
+
+fn Ledger.existing_state(self, page: Page) -> PageState fails Refusal {
+  guest = @guests.get(page.guest) else fail :no_such_guest(page.guest)
+  guest.state(page.number) else fail :no_such_page(page)
+}
+
+// Returns the state of a page that has to be on a frame.
+fn Ledger.resident_state(self, page: Page) -> PageState fails Refusal {
+  state = @existing_state(page)
+  if state is :ballooned { fail :is_ballooned(page) }
+  state
+}
+
+// Every change to a page goes through here, so that the counts keep up with it.
+fn Ledger.set_state(edit self, page: Page, state: PageState) {
+  require @state(page) is not none
+
+  edit guest = @guests[page.guest]
+  previous = guest.state(page.number) else panic("the page exists")
+  guest.set(page.number, state)
+  @counts.move_page(from: previous, to: state)
+}
