@@ -1,7 +1,9 @@
 // A ledger of every guest-physical page on one host, and of the host frames that they use.
 import maps
+import ./frames { SharedFrames }
 import ./page_table { PageTable }
 
+pub type FrameId = frames.FrameId
 pub type PageState = page_table.PageState
 pub type PageCounts = page_table.PageCounts
 
@@ -16,17 +18,23 @@ pub type Refusal =
   | no_such_page(Page)
   | is_ballooned(Page)
   | not_ballooned(Page)
+  | same_page(Page)
 
 pub type Ledger {
   // In the order in which they were added.
   pub readonly guests: Map<Text, PageTable> = Map(),
   // The pages of all the guests together.
   pub readonly counts: PageCounts = PageCounts {},
+  pub readonly shared_frames: SharedFrames = SharedFrames.new(),
 }
   claim @counts.total == maps.sum(@guests, guest => guest.counts.total)
   claim @counts.backed == maps.sum(@guests, guest => guest.counts.backed)
   claim @counts.ballooned == maps.sum(@guests, guest => guest.counts.ballooned)
-  claim @counts.backed + @counts.ballooned == @counts.total
+  claim @counts.merged == maps.sum(@guests, guest => guest.counts.merged)
+  claim @counts.backed + @counts.ballooned + @counts.merged == @counts.total
+  claim every frame: FrameId {
+    @shared_frames.references(frame) == maps.sum(@guests, guest => guest.pages_on(frame))
+  }
 
 pub fn Ledger.new() -> Ledger {
   claim result.guests.is_empty()
@@ -34,7 +42,8 @@ pub fn Ledger.new() -> Ledger {
   Ledger {}
 }
 
-pub fn Ledger.frames_in_use(self) -> Int { @counts.backed }
+// A shared frame counts once, however many pages are on it.
+pub fn Ledger.frames_in_use(self) -> Int { @counts.backed + @shared_frames.size() }
 
 // Returns none if there's no such guest, or it has no such page.
 pub fn Ledger.state(self, page: Page) -> PageState? {
@@ -48,6 +57,20 @@ pub fn Ledger.page_count(self, guest: Text) -> Size? { @guests.get(guest)?.count
 // True if the two ledgers have the same guests, each with the same number of pages.
 pub spec fn same_page_counts(a: Ledger, b: Ledger) -> Bool {
   every guest: Text { a.page_count(guest) == b.page_count(guest) }
+}
+
+// True if the page exists and is on a frame.
+pub spec fn Ledger.is_resident(self, page: Page) -> Bool {
+  @state(page) is some(:backed | :merged(_))
+}
+
+// True if no other page is on this page's frame, so that the frame is freed if the page leaves it.
+pub spec fn Ledger.is_alone(self, page: Page) -> Bool {
+  match @state(page) {
+    some(:backed) => true
+    some(:merged(frame)) => @shared_frames.references(frame) == 1
+    some(:ballooned) | none => false
+  }
 }
 
 // Adds a guest whose pages are all backed.
@@ -70,11 +93,13 @@ pub fn Ledger.add_guest(edit self, name: Text, page_count: Size) fails Refusal {
 
 // Records that the balloon took a page, which gives up its frame.
 pub fn Ledger.inflate(edit self, page: Page) fails Refusal {
-  claim fails == ((old self).state(page) is none | some(:ballooned))
+  claim succeeds == (old self).is_resident(page)
   claim if fails { identical(self, old self) } else { @state(page) == :ballooned }
   claim every other: Page { other == page or @state(other) == (old self).state(other) }
   claim same_page_counts(self, old self)
-  claim if succeeds { @frames_in_use() == (old self).frames_in_use() - 1 }
+  claim if succeeds {
+    @frames_in_use() == (old self).frames_in_use() - Int((old self).is_alone(page))
+  }
 
   _ = @resident_state(page)
   @set_state(page, :ballooned)
@@ -92,6 +117,38 @@ pub fn Ledger.deflate(edit self, page: Page) fails Refusal {
   @set_state(page, :backed)
 }
 
+// Records that two pages with matching contents now share a frame. If just one of them is merged
+// already, the other joins it. Otherwise `second` moves to the frame of `first`.
+pub fn Ledger.merge(edit self, first: Page, second: Page) fails Refusal {
+  claim succeeds
+    == (first != second and (old self).is_resident(first) and (old self).is_resident(second))
+  claim if fails { identical(self, old self) }
+  claim if succeeds {
+    @state(first) is some(:merged(_)) and @state(second) == @state(first)
+  }
+
+  claim every other: Page {
+    other == first or other == second or @state(other) == (old self).state(other)
+  }
+
+  claim same_page_counts(self, old self)
+
+  // A merge saves one frame at most, and never costs one.
+  claim (old self).frames_in_use() - 1 <= @frames_in_use() <= (old self).frames_in_use()
+
+  states = (@resident_state(first), @resident_state(second))
+  if first == second { fail :same_page(first) }
+
+  match states {
+    (:merged(frame), _) => @set_state(second, :merged(frame))
+    (_, :merged(frame)) => @set_state(first, :merged(frame))
+    else => {
+      frame = @share(first)
+      @set_state(second, :merged(frame))
+    }
+  }
+}
+
 fn Ledger.existing_state(self, page: Page) -> PageState fails Refusal {
   guest = @guests.get(page.guest) else fail :no_such_guest(page.guest)
   guest.state(page.number) else fail :no_such_page(page)
@@ -104,12 +161,27 @@ fn Ledger.resident_state(self, page: Page) -> PageState fails Refusal {
   state
 }
 
-// Every change to a page goes through here, so that the counts keep up with it.
+// Turns a backed page's frame into a shared frame, which other pages can then join.
+fn Ledger.share(edit self, page: Page) -> FrameId {
+  require @state(page) == :backed
+
+  frame = @shared_frames.add()
+  @guests[page.guest].set(page.number, :merged(frame))
+  @counts.move_page(from: :backed, to: :merged(frame))
+  frame
+}
+
+// Moves a page to another state, and keeps the page counts and the reference counts up with it.
 fn Ledger.set_state(edit self, page: Page, state: PageState) {
   require @state(page) is not none
+  require if state is :merged(frame) { @shared_frames.has(frame) }
 
   edit guest = @guests[page.guest]
   previous = guest.state(page.number) else panic("the page exists")
   guest.set(page.number, state)
   @counts.move_page(from: previous, to: state)
+
+  // The retain comes first, so that a page that stays on its frame can't free it.
+  if state is :merged(frame) { @shared_frames.retain(frame) }
+  if previous is :merged(frame) { @shared_frames.release(frame) }
 }

@@ -1,21 +1,26 @@
 // The state of each of one guest's pages, and how many pages are in each state.
+import maps
+import ./frames { FrameId }
 
 pub type PageState =
-  | backed     // on a host frame of its own
-  | ballooned  // handed back to the host, and on no frame
+  | backed           // on a host frame of its own
+  | ballooned        // handed back to the host, and on no frame
+  | merged(FrameId)  // on a shared frame
 
 // How many pages are in each state, in one guest or across the host.
-pub data PageCounts { total: Size = 0, backed: Size = 0, ballooned: Size = 0 }
+pub data PageCounts { total: Size = 0, backed: Size = 0, ballooned: Size = 0, merged: Size = 0 }
 
 pub fn PageCounts.move_page(edit self, from: PageState, to: PageState) {
   match from {
     :backed => @backed -= 1
     :ballooned => @ballooned -= 1
+    :merged(_) => @merged -= 1
   }
 
   match to {
     :backed => @backed += 1
     :ballooned => @ballooned += 1
+    :merged(_) => @merged += 1
   }
 }
 
@@ -30,7 +35,9 @@ pub type PageTable { pub readonly counts: PageCounts, exceptions: Exceptions = M
     == range_list(0, @counts.total).count(n => state_in(@exceptions, n) is :backed)
   claim @counts.ballooned
     == range_list(0, @counts.total).count(n => state_in(@exceptions, n) is :ballooned)
-  claim @counts.backed + @counts.ballooned == @counts.total
+  claim @counts.merged
+    == range_list(0, @counts.total).count(n => state_in(@exceptions, n) is :merged(_))
+  claim @counts.backed + @counts.ballooned + @counts.merged == @counts.total
 
 fn state_in(exceptions: Exceptions, number: Int) -> PageState {
   exceptions.get(number) else :backed
@@ -47,16 +54,26 @@ pub fn PageTable.state(self, number: Int) -> PageState? {
   state_in(@exceptions, number)
 }
 
+// Counts the pages that point at a frame, by looking at each page that isn't backed.
+pub fn PageTable.pages_on(self, frame: FrameId) -> Int {
+  Int(maps.count(@exceptions, state => state == :merged(frame)))
+}
+
 pub fn PageTable.set(edit self, number: Int, state: PageState) {
   require 0 <= number < @counts.total
   claim @counts.total == old @counts.total
   claim @state(number) == state
   claim every other: Int { other == number or @state(other) == (old self).state(other) }
+  claim every frame: FrameId {
+    @pages_on(frame) - Int(state == :merged(frame))
+      == (old self).pages_on(frame) - Int((old self).state(number) == :merged(frame))
+  }
 
   @counts.move_page(from: state_in(@exceptions, number), to: state)
   if state is :backed { _ = @exceptions.swap_remove(number) } else { @exceptions[number] = state }
   proof recount(old @exceptions, @exceptions, @counts.total, number, each => each is :backed)
   proof recount(old @exceptions, @exceptions, @counts.total, number, each => each is :ballooned)
+  proof recount(old @exceptions, @exceptions, @counts.total, number, each => each is :merged(_))
 }
 
 // If only one page changes, a count over all the pages changes by that page alone.
