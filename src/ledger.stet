@@ -149,6 +149,21 @@ pub fn Ledger.merge(edit self, first: Page, second: Page) fails Refusal {
   }
 }
 
+// Records a write to a page. A merged page gets a private copy, and a backed one stays as it is.
+pub fn Ledger.write(edit self, page: Page) fails Refusal {
+  claim succeeds == (old self).is_resident(page)
+  claim if fails { identical(self, old self) } else { @state(page) == :backed }
+  claim every other: Page { other == page or @state(other) == (old self).state(other) }
+  claim same_page_counts(self, old self)
+
+  // The copy costs a frame only if other pages stay behind on the old one.
+  claim if succeeds {
+    @frames_in_use() == (old self).frames_in_use() + Int(not (old self).is_alone(page))
+  }
+
+  if @resident_state(page) is :merged(_) { @set_state(page, :backed) }
+}
+
 fn Ledger.existing_state(self, page: Page) -> PageState fails Refusal {
   guest = @guests.get(page.guest) else fail :no_such_guest(page.guest)
   guest.state(page.number) else fail :no_such_page(page)

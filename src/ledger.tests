@@ -55,6 +55,7 @@ test "an event on a page that doesn't exist is refused" {
   page = db(each(-1, 3))
   expect ledger.inflate(page) fails :no_such_page(page)
   expect ledger.deflate(page) fails :no_such_page(page)
+  expect ledger.write(page) fails :no_such_page(page)
   expect ledger.inflate(Page { guest: "mail", number: 0 }) fails :no_such_guest("mail")
 }
 
@@ -118,4 +119,33 @@ test "a shared frame is freed when the balloon takes its last page" {
 
   ledger.inflate(db(0))
   expect ledger.shared_frames.size() == 0 and ledger.frames_in_use() == 5
+}
+
+test "a write gives the writer a private copy, and leaves the other pages shared" {
+  var ledger = two_guests()
+  ledger.merge(web(0), db(0))
+  ledger.merge(web(0), db(1))
+  ledger.write(db(0))
+  expect ledger.state(db(0)) == :backed and ledger.references_at(web(0)) == 2
+  expect ledger.frames_in_use() == 6
+  expect ledger.guests["db"].counts == PageCounts { total: 3, backed: 2, merged: 1 }
+}
+
+test "a write to the last page on a shared frame frees it, and so costs nothing" {
+  var ledger = two_guests()
+  ledger.merge(web(0), db(0))
+  ledger.write(web(0))
+  expect ledger.frames_in_use() == 7 and ledger.shared_frames.size() == 1
+
+  ledger.write(db(0))
+  expect ledger.has_same_pages(two_guests()) and ledger.shared_frames.size() == 0
+}
+
+test "a write to a backed page changes nothing, and one to a ballooned page is refused" {
+  var ledger = two_guests()
+  ledger.write(web(0))
+  expect ledger.has_same_pages(two_guests())
+
+  ledger.inflate(web(0))
+  expect ledger.write(web(0)) fails :is_ballooned(web(0))
 }
