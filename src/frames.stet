@@ -40,7 +40,7 @@ pub fn SharedFrames.add(edit self) -> FrameId {
 }
 
 pub fn SharedFrames.retain(edit self, frame: FrameId) {
-  require @has(frame)
+  require @has(frame) and @references(frame) < Int.max_value()
   claim every id: FrameId {
     @references(id) == (old self).references(id) + Int(id == frame)
   }

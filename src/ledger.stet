@@ -1,4 +1,7 @@
 // A ledger of every guest-physical page on one host, and of the host frames that they use.
+
+must not panic
+
 import maps
 import ./frames { SharedFrames }
 import ./page_table { PageTable }
@@ -139,6 +142,8 @@ pub fn Ledger.merge(edit self, first: Page, second: Page) fails Refusal {
   states = (@resident_state(first), @resident_state(second))
   if first == second { fail :same_page(first) }
 
+  proof page_is_counted(self, first)
+  proof page_is_counted(self, second)
   match states {
     (:merged(frame), _) => @set_state(second, :merged(frame))
     (_, :merged(frame)) => @set_state(first, :merged(frame))
@@ -180,6 +185,7 @@ fn Ledger.resident_state(self, page: Page) -> PageState fails Refusal {
 fn Ledger.share(edit self, page: Page) -> FrameId {
   require @state(page) == :backed
 
+  proof page_is_counted(self, page)
   frame = @shared_frames.add()
   @guests[page.guest].set(page.number, :merged(frame))
   @counts.move_page(from: :backed, to: :merged(frame))
@@ -191,6 +197,11 @@ fn Ledger.set_state(edit self, page: Page, state: PageState) {
   require @state(page) is not none
   require if state is :merged(frame) { @shared_frames.has(frame) }
 
+  proof page_is_counted(self, page)
+  prove if state is :merged(frame) { @shared_frames.references(frame) <= @counts.merged } by {
+    if state is :merged(frame) { references_are_bounded(self, frame) }
+  }
+
   edit guest = @guests[page.guest]
   previous = guest.state(page.number) else panic("the page exists")
   guest.set(page.number, state)
@@ -199,4 +210,38 @@ fn Ledger.set_state(edit self, page: Page, state: PageState) {
   // The retain comes first, so that a page that stays on its frame can't free it.
   if state is :merged(frame) { @shared_frames.retain(frame) }
   if previous is :merged(frame) { @shared_frames.release(frame) }
+}
+
+// No page points at a freed frame, and no frame is kept that no page points at.
+pub proof fn frames_match_pages(ledger: Ledger, frame: FrameId) {
+  claim ledger.shared_frames.has(frame) == any page: Page { ledger.state(page) == :merged(frame) }
+
+  prove every name, guest in ledger.guests {
+    if guest.pages_on(frame) > 0 {
+      any page: Page { ledger.state(page) == :merged(frame) }
+    }
+  } by {
+    prove every number: Int {
+      if guest.state(number) == :merged(frame) {
+        any page: Page { ledger.state(page) == :merged(frame) }
+      }
+    } by {
+      prove ledger.state(Page { guest: name, number }) == :merged(frame)
+    }
+  }
+
+  prove every page: Page {
+    if ledger.state(page) == :merged(frame) { ledger.shared_frames.has(frame) }
+  } by {
+    page_is_counted(ledger, page)
+  }
+}
+
+proof fn page_is_counted(ledger: Ledger, page: Page) {
+  claim if ledger.state(page) is some(state) { ledger.counts.includes(state) }
+  claim if ledger.state(page) is some(:merged(frame)) { ledger.shared_frames.has(frame) }
+}
+
+proof fn references_are_bounded(ledger: Ledger, frame: FrameId) {
+  claim ledger.shared_frames.references(frame) <= ledger.counts.merged
 }

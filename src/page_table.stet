@@ -10,7 +10,20 @@ pub type PageState =
 // How many pages are in each state, in one guest or across the host.
 pub data PageCounts { total: Size = 0, backed: Size = 0, ballooned: Size = 0, merged: Size = 0 }
 
+// True if the counts add up, and have at least one page in this state.
+pub spec fn PageCounts.includes(self, state: PageState) -> Bool {
+  count = match state {
+    :backed => @backed
+    :ballooned => @ballooned
+    :merged(_) => @merged
+  }
+
+  count > 0 and @backed + @ballooned + @merged == @total
+}
+
 pub fn PageCounts.move_page(edit self, from: PageState, to: PageState) {
+  proved require @includes(from)
+
   match from {
     :backed => @backed -= 1
     :ballooned => @ballooned -= 1
@@ -37,6 +50,7 @@ pub type PageTable { pub readonly counts: PageCounts, exceptions: Exceptions = M
     == range_list(0, @counts.total).count(n => state_in(@exceptions, n) is :ballooned)
   claim @counts.merged
     == range_list(0, @counts.total).count(n => state_in(@exceptions, n) is :merged(_))
+  claim @counts.merged == maps.count(@exceptions, state => state is :merged(_))
   claim @counts.backed + @counts.ballooned + @counts.merged == @counts.total
 
 fn state_in(exceptions: Exceptions, number: Int) -> PageState {
@@ -50,12 +64,18 @@ pub fn PageTable.new(page_count: Size) -> PageTable {
 
 // Returns none if the guest has no page with this number.
 pub fn PageTable.state(self, number: Int) -> PageState? {
+  claim if result is some(state) { @counts.includes(state) }
+
   if not 0 <= number < @counts.total { return none }
+  proof page_is_counted(self, number)
   state_in(@exceptions, number)
 }
 
 // Counts the pages that point at a frame, by looking at each page that isn't backed.
 pub fn PageTable.pages_on(self, frame: FrameId) -> Int {
+  claim 0 <= result <= @counts.merged
+  claim (result > 0) == any number: Int { @state(number) == :merged(frame) }
+
   Int(maps.count(@exceptions, state => state == :merged(frame)))
 }
 
@@ -69,11 +89,25 @@ pub fn PageTable.set(edit self, number: Int, state: PageState) {
       == (old self).pages_on(frame) - Int((old self).state(number) == :merged(frame))
   }
 
+  proof page_is_counted(self, number)
   @counts.move_page(from: state_in(@exceptions, number), to: state)
   if state is :backed { _ = @exceptions.swap_remove(number) } else { @exceptions[number] = state }
   proof recount(old @exceptions, @exceptions, @counts.total, number, each => each is :backed)
   proof recount(old @exceptions, @exceptions, @counts.total, number, each => each is :ballooned)
   proof recount(old @exceptions, @exceptions, @counts.total, number, each => each is :merged(_))
+}
+
+proof fn page_is_counted(table: PageTable, number: Int) {
+  spec numbers = range_list(0, table.counts.total)
+
+  require 0 <= number < table.counts.total
+
+  claim table.counts.includes(state_in(table.exceptions, number))
+
+  prove numbers[number] == number
+  count_range(numbers, n => state_in(table.exceptions, n) is :backed)
+  count_range(numbers, n => state_in(table.exceptions, n) is :ballooned)
+  count_range(numbers, n => state_in(table.exceptions, n) is :merged(_))
 }
 
 // If only one page changes, a count over all the pages changes by that page alone.
