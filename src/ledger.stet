@@ -136,8 +136,22 @@ pub fn Ledger.merge(edit self, first: Page, second: Page) fails Refusal {
 
   claim same_page_counts(self, old self)
 
-  // A merge saves one frame at most, and never costs one.
-  claim (old self).frames_in_use() - 1 <= @frames_in_use() <= (old self).frames_in_use()
+  // One page stays on its frame, and the other's frame is freed if nothing else is on it.
+  spec first_moves =
+    (old self).state(first) == :backed and (old self).state(second) is some(:merged(_))
+  spec moved = if first_moves { first } else { second }
+  spec stayed = if first_moves { second } else { first }
+  claim if (old self).state(stayed) is some(:merged(frame)) { @state(stayed) == :merged(frame) }
+  claim if succeeds {
+    @frames_in_use()
+      == (old self).frames_in_use()
+        - Int((old self).is_alone(moved) and @state(moved) != (old self).state(moved))
+  }
+
+  // Two backed pages never land on a frame that holds other contents.
+  claim if succeeds and (old self).state(stayed) == :backed {
+    @state(stayed) is some(:merged(frame)) and not (old @shared_frames).has(frame)
+  }
 
   states = (@resident_state(first), @resident_state(second))
   if first == second { fail :same_page(first) }
