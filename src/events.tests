@@ -1,0 +1,33 @@
+fn web(number: Int) -> Page { Page { guest: "web", number } }
+
+test "each kind of event is read" {
+  expect parse("guest web 4") == :guest("web", 4)
+  expect parse("inflate web 1") == :inflate(web(1))
+  expect parse("deflate web 2") == :deflate(web(2))
+  expect parse("write web 3") == :write(web(3))
+  expect parse(" merge\tweb 0  db 7 ") == :merge(web(0), Page { guest: "db", number: 7 })
+}
+
+test "an event shows as the line that it came from" {
+  line = each("guest web 4", "inflate web 1", "deflate web 2", "write web 3", "merge web 0 db 7")
+  expect parse(line) is some(event) and "{event}" == line
+}
+
+test "blank lines and comments hold no event" {
+  expect parse(each("", " \t", "#", "  # guest web 4")) is none
+}
+
+test "a malformed line says what's wrong with it" {
+  expect parse([0xff]) fails :not_utf8
+  expect parse("swap web 1") fails :unknown_event("swap")
+  expect parse("guest web") fails :wrong_operands("guest NAME PAGES")
+  expect parse("write web 1 2") fails :wrong_operands("write GUEST PAGE")
+  expect parse("merge web 1 db") fails :wrong_operands("merge GUEST PAGE GUEST PAGE")
+}
+
+test "a number is plain digits, up to 2^56" {
+  expect parse("guest web 72057594037927936") == :guest("web", 1 << 56)
+  word = each("-1", "+1", "1.0", "0x10", "72057594037927937", "99999999999999999999")
+  expect parse("guest web {word}") fails :bad_number(word)
+  expect parse("inflate web {word}") fails :bad_number(word)
+}
