@@ -23,6 +23,20 @@ pub type Refusal =
   | not_ballooned(Page)
   | same_page(Page)
 
+pub Refusal is Shown {
+  fn text(self) -> Text {
+    match self {
+      :guest_exists(name) => "there's already a guest named {name}"
+      :too_many_pages => "the guests would have more than 2^56 pages in all"
+      :no_such_guest(name) => "there's no guest named {name}"
+      :no_such_page(page) => "{page.guest} has no page {page.number}"
+      :is_ballooned(page) => "page {page.number} of {page.guest} is in the balloon"
+      :not_ballooned(page) => "page {page.number} of {page.guest} isn't in the balloon"
+      :same_page(page) => "page {page.number} of {page.guest} can't merge with itself"
+    }
+  }
+}
+
 pub type Ledger {
   // In the order in which they were added.
   pub readonly guests: Map<Text, PageTable> = Map(),

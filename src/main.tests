@@ -1,0 +1,102 @@
+// These tests run the real main on a simulated machine.
+import server/scenarios { CommandResult, run_command }
+
+fn with_tool(scene: fn()) {
+  scenarios.run(main, autostart: false, files: [("web.log", "guest web 2\n")], scene)
+}
+
+const web_added = """
+  line 1: guest web 2
+    guest web: pages=2 backed=2 ballooned=0 merged=0
+    host: pages=2 backed=2 ballooned=0 merged=0 shared_frames=0 frames_in_use=2
+
+  """
+
+test "the totals are printed after each step, and for every guest at the end" with scenarios {
+  log = """
+    guest web 4
+    guest db 3
+
+    # Both guests have a page of zeros.
+    merge web 0 db 0
+    merge web 1 web 0
+    inflate db 2
+    write web 0
+    deflate db 2
+    """
+  expected = """
+    line 1: guest web 4
+      guest web: pages=4 backed=4 ballooned=0 merged=0
+      host: pages=4 backed=4 ballooned=0 merged=0 shared_frames=0 frames_in_use=4
+    line 2: guest db 3
+      guest db: pages=3 backed=3 ballooned=0 merged=0
+      host: pages=7 backed=7 ballooned=0 merged=0 shared_frames=0 frames_in_use=7
+    line 5: merge web 0 db 0
+      guest web: pages=4 backed=3 ballooned=0 merged=1
+      guest db: pages=3 backed=2 ballooned=0 merged=1
+      host: pages=7 backed=5 ballooned=0 merged=2 shared_frames=1 frames_in_use=6
+    line 6: merge web 1 web 0
+      guest web: pages=4 backed=2 ballooned=0 merged=2
+      host: pages=7 backed=4 ballooned=0 merged=3 shared_frames=1 frames_in_use=5
+    line 7: inflate db 2
+      guest db: pages=3 backed=1 ballooned=1 merged=1
+      host: pages=7 backed=3 ballooned=1 merged=3 shared_frames=1 frames_in_use=4
+    line 8: write web 0
+      guest web: pages=4 backed=3 ballooned=0 merged=1
+      host: pages=7 backed=4 ballooned=1 merged=2 shared_frames=1 frames_in_use=5
+    line 9: deflate db 2
+      guest db: pages=3 backed=2 ballooned=0 merged=1
+      host: pages=7 backed=5 ballooned=0 merged=2 shared_frames=1 frames_in_use=6
+    end of log
+      guest web: pages=4 backed=3 ballooned=0 merged=1
+      guest db: pages=3 backed=2 ballooned=0 merged=1
+      host: pages=7 backed=5 ballooned=0 merged=2 shared_frames=1 frames_in_use=6
+
+    """
+  with_tool(() => {
+    expect run_command("", input: log) == CommandResult { stdout: expected }
+  })
+}
+
+test "an empty log uses no frames" with scenarios {
+  host = "host: pages=0 backed=0 ballooned=0 merged=0 shared_frames=0 frames_in_use=0"
+  with_tool(() => {
+    expect run_command("-", input: "") == CommandResult { stdout: "end of log\n  {host}\n" }
+  })
+}
+
+table BadEvent | line: Str                    | message: Str {
+  taken        | "guest web 1"                | "there's already a guest named web"
+  huge         | "guest db 72057594037927935" | "the guests would have more than 2^56 pages in all"
+  no_guest     | "write db 0"                 | "there's no guest named db"
+  no_page      | "inflate web 2"              | "web has no page 2"
+  backed       | "deflate web 0"              | "page 0 of web isn't in the balloon"
+  itself       | "merge web 1 web 1"          | "page 1 of web can't merge with itself"
+  short        | "write web"                  | "expected write GUEST PAGE"
+  negative     | "write web -1"               | "expected a whole number from 0 to 2^56, but found -1"
+}
+
+test "a bad line stops the replay, after the steps before it" with scenarios {
+  bad = each(BadEvent.all)
+  stderr = "guest-ledger: line 2: {bad.message}\n"
+  with_tool(() => {
+    expect run_command("", input: "guest web 2\n{bad.line}\nwrite web 0\n")
+      == CommandResult { exit_code: 1, stdout: web_added, stderr }
+  })
+}
+
+test "the log can be a file, which has to exist" with scenarios {
+  with_tool(() => {
+    expect run_command("web.log") == run_command("", input: "guest web 2\n")
+    expect run_command("x")
+      == CommandResult { exit_code: 2, stderr: "guest-ledger: \"x\": no such file or folder\n" }
+  })
+}
+
+test "a guest's name can't send escapes to the terminal" with scenarios {
+  with_tool(() => {
+    ran = run_command("", input: "guest \u{1b}[2J 1\nwrite \u{1b}[2J 1\n")
+    expect ran.exit_code == 1 and ran.stdout.contains("[2J") and ran.stderr.contains("[2J")
+    expect not ran.stdout.has(0x1b) and not ran.stderr.has(0x1b)
+  })
+}
