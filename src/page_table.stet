@@ -105,6 +105,8 @@ proof fn page_is_counted(table: PageTable, number: Int) {
   claim table.counts.includes(state_in(table.exceptions, number))
 
   prove numbers[number] == number
+
+  // The page is among those that its own state's count visits, so that count isn't 0.
   count_range(numbers, n => state_in(table.exceptions, n) is :backed)
   count_range(numbers, n => state_in(table.exceptions, n) is :ballooned)
   count_range(numbers, n => state_in(table.exceptions, n) is :merged(_))
