@@ -54,13 +54,17 @@ pub type Ledger {
   }
 
 pub fn Ledger.new() -> Ledger {
-  claim result.guests.is_empty()
+  claim result.guests.is_empty() and result.frames_in_use() == 0
 
   Ledger {}
 }
 
 // A shared frame counts once, however many pages are on it.
-pub fn Ledger.frames_in_use(self) -> Int { @counts.backed + @shared_frames.size() }
+pub fn Ledger.frames_in_use(self) -> Int {
+  claim result == maps.sum(@guests, guest => guest.counts.backed) + @shared_frames.size()
+
+  @counts.backed + @shared_frames.size()
+}
 
 // Returns none if there's no such guest, or it has no such page.
 pub fn Ledger.state(self, page: Page) -> PageState? {
@@ -101,6 +105,8 @@ pub fn Ledger.add_guest(edit self, name: Text, page_count: Size) fails Refusal {
   claim every other: Text {
     other == name or identical(@guests.get(other), (old @guests).get(other))
   }
+
+  claim if succeeds { @frames_in_use() == (old self).frames_in_use() + page_count }
 
   if @guests.has(name) { fail :guest_exists(name) }
   @counts.total = Size.of(@counts.total + page_count) else fail :too_many_pages
