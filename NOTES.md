@@ -13,3 +13,11 @@
 4. No merge, write or balloon event changes a guest's total page count, and each of its pages is counted once: as backed, ballooned or merged.
 5. An event changes only the pages that it names, and a refused event changes nothing.
 6. After a write, the writer has a frame of its own.
+
+## Other rules
+- A guest may have no pages. Guests can't be removed or resized.
+- All the guests together may have up to 2^56 pages, so that the totals can't overflow.
+- The ledger never sees a page's contents, so it takes the caller's word that merged pages match. They may belong to one guest.
+- Merging two pages that already share a frame is accepted, and changes nothing.
+- In the library, a guest's name is any text, and case matters. In a log it's one word, and control characters in it are replaced when it's printed.
+- Numbers in a log are plain decimal digits. A comment takes a whole line.
