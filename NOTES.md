@@ -19,5 +19,6 @@
 - All the guests together may have up to 2^56 pages, so that the totals can't overflow.
 - The ledger never sees a page's contents, so it takes the caller's word that merged pages match. They may belong to one guest.
 - Merging two pages that already share a frame is accepted, and changes nothing.
+- If a merge could be refused for several reasons, a fault in its first page is given before one in its second, and both before their being the same page.
 - In the library, a guest's name is any text, and case matters. In a log it's one word, and control characters in it are replaced when it's printed.
 - Numbers in a log are plain decimal digits. A comment takes a whole line.
