@@ -1,5 +1,7 @@
 // These tests run the real main on a simulated machine.
 import server/scenarios { CommandResult, run_command }
+import ./ledger { PageCounts }
+import ./model { Guest, Host, Spot, Step }
 
 fn with_tool(scene: fn()) {
   scenarios.run(main, autostart: false, files: [("web.log", "guest web 2\n")], scene)
@@ -58,6 +60,15 @@ test "the totals are printed after each step, and for every guest at the end" wi
   })
 }
 
+test "between two shared frames, it's the second page in the line that moves" with scenarios {
+  log = "guest a 5\nmerge a 0 a 1\nmerge a 2 a 3\nwrite a 3\n"
+  with_tool(() => {
+    // Page 2 is alone on its frame, which is freed if page 2 moves, but not if page 0 does.
+    expect run_command("", input: "{log}merge a 0 a 2\n").stdout.ends_with(" frames_in_use=3\n")
+    expect run_command("", input: "{log}merge a 2 a 0\n").stdout.ends_with(" frames_in_use=4\n")
+  })
+}
+
 test "an empty log uses no frames" with scenarios {
   host = "host: pages=0 backed=0 ballooned=0 merged=0 shared_frames=0 frames_in_use=0"
   with_tool(() => {
@@ -99,4 +110,70 @@ test "a guest's name can't send escapes to the terminal" with scenarios {
     expect ran.exit_code == 1 and ran.stdout.contains("[2J") and ran.stderr.contains("[2J")
     expect not ran.stdout.has(0x1b) and not ran.stderr.has(0x1b)
   })
+}
+
+// The rest works out the command's whole output from the model.
+
+fn operands(spot: Spot) -> Text { "{spot.guest.text} {spot.number}" }
+
+// Returns a step's line in the log, and the guests that it names.
+fn line_for(step: Step) -> (Text, List<Guest>) {
+  match step {
+    :guest(guest, page_count) => ("guest {guest.text} {page_count}", [guest])
+    :inflate(spot) => ("inflate {operands(spot)}", [spot.guest])
+    :deflate(spot) => ("deflate {operands(spot)}", [spot.guest])
+    :write(spot) => ("write {operands(spot)}", [spot.guest])
+    :merge(a, b) => ("merge {operands(a)} {operands(b)}", Set.of([a.guest, b.guest]).keys())
+  }
+}
+
+fn columns(counts: PageCounts) -> Text {
+  "pages={counts.total} backed={counts.backed} ballooned={counts.ballooned} merged={counts.merged}"
+}
+
+fn totals(host: Host, guests: [Guest]) -> Text {
+  lines = guests.map(guest => "  guest {guest.text}: {columns(host.counts([guest]))}\n")
+  frames = "shared_frames={host.shared_frames()} frames_in_use={host.frames_in_use()}"
+  "{lines.join("")}  host: {columns(host.counts(Guest.all))} {frames}\n"
+}
+
+fn expected_result(steps: [Step]) -> CommandResult {
+  var host = Host.new(), stdout = ""
+  for index, step in steps {
+    if host.attempt(step) is some(refusal) {
+      stderr = "guest-ledger: line {index + 1}: {refusal}\n"
+      return CommandResult { exit_code: 1, stdout, stderr }
+    }
+
+    (line, guests) = line_for(step)
+    stdout.add("line {index + 1}: {line}\n{totals(host, guests)}")
+  }
+
+  CommandResult { stdout: "{stdout}end of log\n{totals(host, host.guests)}" }
+}
+
+// The command stops at its first refusal, so a random log wouldn't get far with them left in.
+fn without_refusals(steps: [Step]) -> List<Step> {
+  var host = Host.new(), accepted = List<Step>()
+  for step in steps {
+    if host.attempt(step) is none { accepted.push(step) }
+  }
+
+  accepted
+}
+
+fn compare_with_model(steps: [Step]) {
+  log = steps.map(step => "{line_for(step).0}\n").join("")
+  with_tool(() => { expect run_command("", input: log) == expected_result(steps) })
+}
+
+test "the command prints the model's totals all through a long walk" (seed: u64) with scenarios {
+  compare_with_model(without_refusals(model.long_walk(seed)))
+}
+
+test "it stops where the model refuses a step, for the same reason" (
+  accepted: List<Step>,
+  rest: List<Step>,
+) with scenarios {
+  compare_with_model(without_refusals(model.two_guests_sharing(3) + accepted) + rest)
 }

@@ -4,28 +4,39 @@ import random
 import ./ledger { Ledger, Page, PageCounts, Refusal }
 
 // There are few guests and pages, so that random steps often meet. Two names differ only in case.
-table Guest | text: Str {
-  a         | "a"
-  b         | "b"
-  c         | "c"
-  capital_a | "A"
+pub table Guest | text: Str {
+  a             | "a"
+  b             | "b"
+  c             | "c"
+  capital_a     | "A"
 }
 
 // A page's number, or a guest's size. So no guest has the last page.
-type Number = Int where 0 <= it <= 4
+pub type Number = Int where 0 <= it <= 4
 
-data Spot { guest: Guest, number: Number }
+pub data Spot { guest: Guest, number: Number }
 
 fn at(guest: Guest, number: Number) -> Spot { Spot { guest, number } }
 
 fn Spot.page(self) -> Page { Page { guest: @guest.text, number: @number } }
 
-type Step = guest(Guest, Number) | inflate(Spot) | deflate(Spot) | merge(Spot, Spot) | write(Spot)
+pub type Step =
+  | guest(Guest, Number)
+  | inflate(Spot)
+  | deflate(Spot)
+  | merge(Spot, Spot)
+  | write(Spot)
 
 // A ballooned page has no frame.
 type Mapping { frame: Int?, is_merged: Bool = false }
 
-type Host { guests: List<Guest> = [], pages: Map<Spot, Mapping> = Map(), next_frame: Int = 0 }
+pub type Host {
+  pub readonly guests: List<Guest> = [],
+  pages: Map<Spot, Mapping> = Map(),
+  next_frame: Int = 0,
+}
+
+pub fn Host.new() -> Host { Host {} }
 
 fn Host.give_frame(edit self, spot: Spot) {
   @pages[spot] = Mapping { frame: @next_frame }
@@ -42,7 +53,7 @@ fn Host.frame_of(self, spot: Spot) -> Int fails Refusal {
 }
 
 // Takes the step, or else returns why it makes no sense.
-fn Host.attempt(edit self, step: Step) -> Refusal? {
+pub fn Host.attempt(edit self, step: Step) -> Refusal? {
   match step {
     :guest(guest, page_count) => {
       if @guests.has(guest) { return :guest_exists(guest.text) }
@@ -75,7 +86,7 @@ fn Host.attempt(edit self, step: Step) -> Refusal? {
   none
 }
 
-fn Host.counts(self, guests: [Guest]) -> PageCounts {
+pub fn Host.counts(self, guests: [Guest]) -> PageCounts {
   pages = @pages.filter_map((spot, page) => if guests.has(spot.guest) { some(page) } else { none })
   PageCounts {
     total: pages.size,
@@ -87,9 +98,9 @@ fn Host.counts(self, guests: [Guest]) -> PageCounts {
 
 fn distinct_frames(pages: [Mapping]) -> Size { Set.of(pages.filter_map(page => page.frame)).size }
 
-fn Host.frames_in_use(self) -> Size { distinct_frames(@pages.values()) }
+pub fn Host.frames_in_use(self) -> Size { distinct_frames(@pages.values()) }
 
-fn Host.shared_frames(self) -> Size {
+pub fn Host.shared_frames(self) -> Size {
   distinct_frames(@pages.values().filter(page => page.is_merged))
 }
 
@@ -97,7 +108,7 @@ fn any_spot(edit rng: random.Rng) -> Spot { at(Guest.all[rng.below(Guest.all.siz
 
 // Generated lists are short, and seldom build several shared frames. This one is long and mostly
 // merges, and its later guests arrive when others already share frames.
-fn long_walk(seed: u64) -> List<Step> {
+pub fn long_walk(seed: u64) -> List<Step> {
   var rng = random.new(seed), steps: List<Step> = [:guest(:b, 4), :guest(:a, 4)]
   for _ in 0..200 {
     spot = any_spot(edit rng)
@@ -113,7 +124,7 @@ fn long_walk(seed: u64) -> List<Step> {
   steps
 }
 
-fn two_guests_sharing(frame_count: Number) -> List<Step> {
+pub fn two_guests_sharing(frame_count: Number) -> List<Step> {
   var steps: List<Step> = [:guest(:a, 4), :guest(:b, 3)]
   for number in 0..frame_count { steps.push(:merge(at(:a, number), at(:b, number))) }
   steps
@@ -158,7 +169,7 @@ fn expect_agreement(book: Ledger, host: Host) {
 }
 
 fn compare(steps: [Step]) {
-  var book = Ledger.new(), host = Host {}
+  var book = Ledger.new(), host = Host.new()
   for step in steps {
     expect attempt(edit book, step) == host.attempt(step)
     expect_agreement(book, host)
@@ -181,7 +192,7 @@ test "long walks reach five shared frames, and add a guest beside three" {
     steps = long_walk(u64(seed))
     compare(steps)
 
-    var host = Host {}
+    var host = Host.new()
     for step in steps {
       is_arrival = host.attempt(step) is none and step is :guest(_, _)
       most_shared = max(most_shared, host.shared_frames())
