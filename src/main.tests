@@ -84,6 +84,7 @@ table BadEvent | line: Str                    | message: Str {
   backed       | "deflate web 0"              | "page 0 of web isn't in the balloon"
   itself       | "merge web 1 web 1"          | "page 1 of web can't merge with itself"
   short        | "write web"                  | "expected write GUEST PAGE"
+  unknown      | "swap web 1"                 | "expected guest, inflate, deflate, merge or write, but found swap"
   negative     | "write web -1"               | "expected a whole number from 0 to 2^56, but found -1"
 }
 
@@ -93,6 +94,37 @@ test "a bad line stops the replay, after the steps before it" with scenarios {
   with_tool(() => {
     expect run_command("", input: "guest web 2\n{bad.line}\nwrite web 0\n")
       == CommandResult { exit_code: 1, stdout: web_added, stderr }
+  })
+}
+
+test "a line that isn't UTF-8 stops the replay too" with scenarios {
+  stderr = "guest-ledger: line 2: the line isn't UTF-8\n"
+  with_tool(() => {
+    expect run_command("", input: concat(["guest web 2\nguest ", [0xff], " 1\n"]))
+      == CommandResult { exit_code: 1, stdout: web_added, stderr }
+  })
+}
+
+table BadUsage | arguments: Str    | message: Str {
+  unknown      | "--nope"          | "unknown option --nope"
+  after_log    | "web.log --nope"  | "unknown option --nope"
+  two_logs     | "web.log web.log" | "too many arguments for [LOG]: expected at most 1"
+  empty_path   | "''"              | "LOG: the path is empty"
+}
+
+test "a wrong option exits with 2, and replays nothing" with scenarios {
+  bad = each(BadUsage.all)
+  with_tool(() => {
+    expect run_command(bad.arguments, input: "guest web 2\n")
+      == CommandResult { exit_code: 2, stderr: "guest-ledger: {bad.message} (see --help)\n" }
+  })
+}
+
+test "asking for help isn't a wrong option" with scenarios {
+  with_tool(() => {
+    ran = run_command("--help")
+    expect ran.exit_code == 0 and ran.stderr == ""
+    expect ran.stdout.starts_with("usage: guest-ledger [LOG]\n")
   })
 }
 
