@@ -22,3 +22,4 @@
 - If a merge could be refused for several reasons, a fault in its first page is given before one in its second, and both before their being the same page.
 - In the library, a guest's name is any text, and case matters. In a log it's one word, and control characters in it are replaced when it's printed.
 - Numbers in a log are plain decimal digits. A comment takes a whole line.
+- If the text of `--help` can't be written, the command exits with 101, which is Stet's own code for lost output.

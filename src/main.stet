@@ -18,7 +18,7 @@ Options is cli.Cli { log as "LOG" }
 type BadLine { number: Int, reason: Text }
 
 fn replay_log(input: Path?) {
-  var book = Ledger.new(), line_number = 0
+  var book = Ledger.new(), line_number = 0, bad_line: BadLine? = none
   io.with_stdout(add => {
     io.reader_or_stdin(input).each_line(line => {
       line_number += 1
@@ -27,10 +27,16 @@ fn replay_log(input: Path?) {
       }
 
       add(report)
-    })
+    }) catch BadLine(bad) {
+      // If this failure left with_stdout, it would hide that the earlier totals were lost.
+      bad_line = bad
+      return
+    }
 
     add(replay.summary(book))
   })
+
+  if bad_line is some(bad) { fail bad }
 }
 
 fn main() -> u8 {
