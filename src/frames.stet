@@ -16,7 +16,19 @@ pub fn SharedFrames.new() -> SharedFrames {
   SharedFrames {}
 }
 
-pub fn SharedFrames.size(self) -> Size { @by_id.size() }
+pub fn SharedFrames.size(self) -> Size {
+  claim result == @ids().size
+
+  @by_id.size()
+}
+
+// Lists each frame once.
+pub spec fn SharedFrames.ids(self) -> [FrameId] {
+  claim result.all_distinct(frame => frame)
+  claim every frame: FrameId { result.has(frame) == @has(frame) }
+
+  @by_id.ids()
+}
 
 pub fn SharedFrames.has(self, frame: FrameId) -> Bool { @by_id.has(frame) }
 

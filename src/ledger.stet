@@ -1,5 +1,7 @@
 // A ledger of every guest-physical page on one host, and of the host frames that they use.
 
+part census
+
 must not panic
 
 import maps
@@ -62,7 +64,10 @@ pub fn Ledger.new() -> Ledger {
 // A shared frame counts once, however many pages are on it.
 pub fn Ledger.frames_in_use(self) -> Int {
   claim result == maps.sum(@guests, guest => guest.counts.backed) + @shared_frames.size()
+  claim result == @pages_backed_alone() + @distinct_shared_frames()
 
+  proof backed_pages_are_counted(self)
+  proof shared_frames_count_once(self)
   @counts.backed + @shared_frames.size()
 }
 

@@ -51,6 +51,10 @@ pub type PageTable { pub readonly counts: PageCounts, exceptions: Exceptions = M
   claim @counts.merged
     == range_list(0, @counts.total).count(n => state_in(@exceptions, n) is :merged(_))
   claim @counts.merged == maps.count(@exceptions, state => state is :merged(_))
+  claim every frame: FrameId {
+    maps.count(@exceptions, state => state == :merged(frame))
+      == range_list(0, @counts.total).count(n => state_in(@exceptions, n) == :merged(frame))
+  }
   claim @counts.backed + @counts.ballooned + @counts.merged == @counts.total
 
 fn state_in(exceptions: Exceptions, number: Int) -> PageState {
@@ -69,6 +73,15 @@ pub fn PageTable.state(self, number: Int) -> PageState? {
   if not 0 <= number < @counts.total { return none }
   proof page_is_counted(self, number)
   state_in(@exceptions, number)
+}
+
+// The state of each page, by number.
+pub spec fn PageTable.states(self) -> [PageState] {
+  claim result.size == @counts.total
+  claim every number: Int { result.get(number) == @state(number) }
+  claim result.count(state => state is :backed) == @counts.backed
+
+  range_list(0, @counts.total).map(number => state_in(@exceptions, number))
 }
 
 // Counts the pages that point at a frame, by looking at each page that isn't backed.
@@ -95,6 +108,16 @@ pub fn PageTable.set(edit self, number: Int, state: PageState) {
   proof recount(old @exceptions, @exceptions, @counts.total, number, each => each is :backed)
   proof recount(old @exceptions, @exceptions, @counts.total, number, each => each is :ballooned)
   proof recount(old @exceptions, @exceptions, @counts.total, number, each => each is :merged(_))
+  prove every frame: FrameId {
+    maps.count(@exceptions, each => each == :merged(frame))
+      == range_list(0, @counts.total).count(n => state_in(@exceptions, n) == :merged(frame))
+  } by {
+    recount(old @exceptions, @exceptions, @counts.total, number, each => each == :merged(frame))
+  }
+}
+
+pub proof fn pages_on_visits_all(table: PageTable, frame: FrameId) {
+  claim table.pages_on(frame) == table.states().count(state => state == :merged(frame))
 }
 
 proof fn page_is_counted(table: PageTable, number: Int) {
