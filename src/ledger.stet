@@ -73,12 +73,22 @@ pub fn Ledger.frames_in_use(self) -> Int {
 
 // Returns none if there's no such guest, or it has no such page.
 pub fn Ledger.state(self, page: Page) -> PageState? {
+  claim result
+    == if @guests.get(page.guest) is some(table) { table.states().get(page.number) } else { none }
+
   guest = try @guests.get(page.guest)
   guest.state(page.number)
 }
 
 // Returns none if there's no such guest.
-pub fn Ledger.page_count(self, guest: Text) -> Size? { @guests.get(guest)?.counts.total }
+pub fn Ledger.page_count(self, guest: Text) -> Size? {
+  claim (result is not none) == @guests.has(guest)
+  claim every number: Int {
+    (@state(Page { guest, number }) is not none) == (0 <= number < (result else 0))
+  }
+
+  @guests.get(guest)?.counts.total
+}
 
 // True if the two ledgers have the same guests, each with the same number of pages.
 pub spec fn same_page_counts(a: Ledger, b: Ledger) -> Bool {
@@ -105,6 +115,10 @@ pub fn Ledger.add_guest(edit self, name: Text, page_count: Size) fails Refusal {
   claim if fails { identical(self, old self) }
   claim if succeeds {
     @page_count(name) == page_count and @guests[name].counts.backed == page_count
+  }
+
+  claim if succeeds {
+    every number in 0..page_count { @state(Page { guest: name, number }) == :backed }
   }
 
   claim every other: Text {
@@ -223,6 +237,11 @@ fn Ledger.resident_state(self, page: Page) -> PageState fails Refusal {
 // Turns a backed page's frame into a shared frame, which other pages can then join.
 fn Ledger.share(edit self, page: Page) -> FrameId {
   require @state(page) == :backed
+  claim @state(page) == :merged(result)
+  claim every other: Page { other == page or @state(other) == (old self).state(other) }
+  claim same_page_counts(self, old self)
+  claim not (old @shared_frames).has(result) and @shared_frames.has(result)
+  claim @frames_in_use() == (old self).frames_in_use()
 
   proof page_is_counted(self, page)
   frame = @shared_frames.add()
@@ -235,6 +254,16 @@ fn Ledger.share(edit self, page: Page) -> FrameId {
 fn Ledger.set_state(edit self, page: Page, state: PageState) {
   require @state(page) is not none
   require if state is :merged(frame) { @shared_frames.has(frame) }
+  claim @state(page) == state
+  claim every other: Page { other == page or @state(other) == (old self).state(other) }
+  claim same_page_counts(self, old self)
+  claim @frames_in_use()
+    == (old self).frames_in_use()
+      + if (old self).state(page) == state {
+        0
+      } else {
+        Int(state is :backed) - Int((old self).is_alone(page))
+      }
 
   proof page_is_counted(self, page)
   prove if state is :merged(frame) { @shared_frames.references(frame) <= @counts.merged } by {
@@ -279,6 +308,17 @@ pub proof fn frames_match_pages(ledger: Ledger, frame: FrameId) {
 proof fn page_is_counted(ledger: Ledger, page: Page) {
   claim if ledger.state(page) is some(state) { ledger.counts.includes(state) }
   claim if ledger.state(page) is some(:merged(frame)) { ledger.shared_frames.has(frame) }
+
+  // The page's guest counts it, and no sum over the guests is less than that guest's part.
+  guest_is_in_sum(ledger.guests, page.guest, guest => guest.counts.backed)
+  guest_is_in_sum(ledger.guests, page.guest, guest => guest.counts.ballooned)
+  guest_is_in_sum(ledger.guests, page.guest, guest => guest.counts.merged)
+}
+
+proof fn guest_is_in_sum(guests: Map<Text, PageTable>, name: Text, amount: fn(PageTable) -> Size) {
+  claim if guests.get(name) is some(guest) {
+    amount(guest) <= maps.sum(guests, each => amount(each))
+  }
 }
 
 proof fn references_are_bounded(ledger: Ledger, frame: FrameId) {

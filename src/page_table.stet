@@ -23,6 +23,10 @@ pub spec fn PageCounts.includes(self, state: PageState) -> Bool {
 
 pub fn PageCounts.move_page(edit self, from: PageState, to: PageState) {
   proved require @includes(from)
+  claim @total == old @total
+  claim @backed == old @backed - Int(from is :backed) + Int(to is :backed)
+  claim @ballooned == old @ballooned - Int(from is :ballooned) + Int(to is :ballooned)
+  claim @merged == old @merged - Int(from is :merged(_)) + Int(to is :merged(_))
 
   match from {
     :backed => @backed -= 1
@@ -63,11 +67,15 @@ fn state_in(exceptions: Exceptions, number: Int) -> PageState {
 
 // Returns a table in which every page is backed.
 pub fn PageTable.new(page_count: Size) -> PageTable {
+  claim result.counts.total == page_count
+  claim every number in 0..page_count { result.state(number) == :backed }
+
   PageTable { counts: PageCounts { total: page_count, backed: page_count } }
 }
 
 // Returns none if the guest has no page with this number.
 pub fn PageTable.state(self, number: Int) -> PageState? {
+  claim (result is not none) == (0 <= number < @counts.total)
   claim if result is some(state) { @counts.includes(state) }
 
   if not 0 <= number < @counts.total { return none }
@@ -80,6 +88,8 @@ pub spec fn PageTable.states(self) -> [PageState] {
   claim result.size == @counts.total
   claim every number: Int { result.get(number) == @state(number) }
   claim result.count(state => state is :backed) == @counts.backed
+  claim result.count(state => state is :ballooned) == @counts.ballooned
+  claim result.count(state => state is :merged(_)) == @counts.merged
 
   range_list(0, @counts.total).map(number => state_in(@exceptions, number))
 }
@@ -94,7 +104,13 @@ pub fn PageTable.pages_on(self, frame: FrameId) -> Int {
 
 pub fn PageTable.set(edit self, number: Int, state: PageState) {
   require 0 <= number < @counts.total
+  spec previous = state_in(old @exceptions, number)
   claim @counts.total == old @counts.total
+  claim @counts.backed == old @counts.backed - Int(previous is :backed) + Int(state is :backed)
+  claim @counts.ballooned
+    == old @counts.ballooned - Int(previous is :ballooned) + Int(state is :ballooned)
+  claim @counts.merged
+    == old @counts.merged - Int(previous is :merged(_)) + Int(state is :merged(_))
   claim @state(number) == state
   claim every other: Int { other == number or @state(other) == (old self).state(other) }
   claim every frame: FrameId {
