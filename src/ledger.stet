@@ -100,6 +100,16 @@ pub spec fn Ledger.is_resident(self, page: Page) -> Bool {
   @state(page) is some(:backed | :merged(_))
 }
 
+// Why a page isn't on a frame, or none if it is.
+pub spec fn Ledger.why_not_resident(self, page: Page) -> Refusal? {
+  match @state(page) {
+    none if not @guests.has(page.guest) => :no_such_guest(page.guest)
+    none => :no_such_page(page)
+    some(:ballooned) => :is_ballooned(page)
+    some(:backed | :merged(_)) => none
+  }
+}
+
 // True if no other page is on this page's frame, so that the frame is freed if the page leaves it.
 pub spec fn Ledger.is_alone(self, page: Page) -> Bool {
   match @state(page) {
@@ -112,6 +122,10 @@ pub spec fn Ledger.is_alone(self, page: Page) -> Bool {
 // Adds a guest whose pages are all backed.
 pub fn Ledger.add_guest(edit self, name: Text, page_count: Size) fails Refusal {
   claim fails == (old @guests.has(name) or old @counts.total + page_count > Size.largest())
+  claim if fails refusal {
+    if old @guests.has(name) { refusal == :guest_exists(name) } else { refusal == :too_many_pages }
+  }
+
   claim if fails { identical(self, old self) }
   claim if succeeds {
     @page_count(name) == page_count and @guests[name].counts.backed == page_count
@@ -136,6 +150,7 @@ pub fn Ledger.add_guest(edit self, name: Text, page_count: Size) fails Refusal {
 // Records that the balloon took a page, which gives up its frame.
 pub fn Ledger.inflate(edit self, page: Page) fails Refusal {
   claim succeeds == (old self).is_resident(page)
+  claim if fails refusal { (old self).why_not_resident(page) == refusal }
   claim if fails { identical(self, old self) } else { @state(page) == :ballooned }
   claim every other: Page { other == page or @state(other) == (old self).state(other) }
   claim same_page_counts(self, old self)
@@ -150,6 +165,10 @@ pub fn Ledger.inflate(edit self, page: Page) fails Refusal {
 // Records that the balloon gave a page back, which gets a frame of its own.
 pub fn Ledger.deflate(edit self, page: Page) fails Refusal {
   claim succeeds == ((old self).state(page) == :ballooned)
+  claim if fails refusal {
+    refusal == ((old self).why_not_resident(page) else :not_ballooned(page))
+  }
+
   claim if fails { identical(self, old self) } else { @state(page) == :backed }
   claim every other: Page { other == page or @state(other) == (old self).state(other) }
   claim same_page_counts(self, old self)
@@ -164,6 +183,13 @@ pub fn Ledger.deflate(edit self, page: Page) fails Refusal {
 pub fn Ledger.merge(edit self, first: Page, second: Page) fails Refusal {
   claim succeeds
     == (first != second and (old self).is_resident(first) and (old self).is_resident(second))
+  claim if fails refusal {
+    refusal
+      == ((old self).why_not_resident(first)
+        else (old self).why_not_resident(second)
+        else :same_page(first))
+  }
+
   claim if fails { identical(self, old self) }
   claim if succeeds {
     @state(first) is some(:merged(_)) and @state(second) == @state(first)
@@ -210,6 +236,7 @@ pub fn Ledger.merge(edit self, first: Page, second: Page) fails Refusal {
 // Records a write to a page. A merged page gets a private copy, and a backed one stays as it is.
 pub fn Ledger.write(edit self, page: Page) fails Refusal {
   claim succeeds == (old self).is_resident(page)
+  claim if fails refusal { (old self).why_not_resident(page) == refusal }
   claim if fails { identical(self, old self) } else { @state(page) == :backed }
   claim every other: Page { other == page or @state(other) == (old self).state(other) }
   claim same_page_counts(self, old self)
