@@ -17,6 +17,19 @@ test "blank lines and comments hold no event" {
   expect parse(each("", " \t", "#", "  # guest web 4")) is none
 }
 
+test "a comment takes a whole line, and needn't be UTF-8" {
+  expect parse("write web 1 # why") fails :wrong_operands("write GUEST PAGE")
+  expect parse("guest #1 4") == :guest("#1", 4)
+  expect parse(['#', 0xff]) is none
+}
+
+test "each event takes exactly its own operands" {
+  verb = each("inflate", "deflate", "write")
+  expect parse("{verb}{each("", " web", " web 1 2")}") fails :wrong_operands("{verb} GUEST PAGE")
+  expect parse("guest web 4 5") fails :wrong_operands("guest NAME PAGES")
+  expect parse("merge web 1 db 2 3") fails :wrong_operands("merge GUEST PAGE GUEST PAGE")
+}
+
 test "a malformed line says what's wrong with it" {
   expect parse([0xff]) fails :not_utf8
   expect parse("swap web 1") fails :unknown_event("swap")
@@ -30,4 +43,6 @@ test "a number is plain digits, up to 2^56" {
   word = each("-1", "+1", "1.0", "0x10", "72057594037927937", "99999999999999999999")
   expect parse("guest web {word}") fails :bad_number(word)
   expect parse("inflate web {word}") fails :bad_number(word)
+  expect parse("merge web {word} db 0") fails :bad_number(word)
+  expect parse("merge web 0 db {word}") fails :bad_number(word)
 }

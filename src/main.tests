@@ -136,6 +136,24 @@ test "the log can be a file, which has to exist" with scenarios {
   })
 }
 
+test "a log may come from Windows, or lack its last line break" with scenarios {
+  log = each("\u{feff}guest web 2\r\n\r\nwrite web 1\r\n", "guest web 2\n\nwrite web 1")
+  with_tool(() => {
+    expect run_command("", input: log) == run_command("", input: "guest web 2\n\nwrite web 1\n")
+  })
+}
+
+test "the host can have exactly 2^56 pages, and the last of them can be used" with scenarios {
+  log = "guest web 72057594037927936\nmerge web 72057594037927935 web 0\n"
+  pages = "pages=72057594037927936 backed=72057594037927934 ballooned=0 merged=2"
+  frames = "shared_frames=1 frames_in_use=72057594037927935"
+  with_tool(() => {
+    ran = run_command("", input: log)
+    expect ran.exit_code == 0
+    expect ran.stdout.ends_with("end of log\n  guest web: {pages}\n  host: {pages} {frames}\n")
+  })
+}
+
 test "a guest's name can't send escapes to the terminal" with scenarios {
   with_tool(() => {
     ran = run_command("", input: "guest \u{1b}[2J 1\nwrite \u{1b}[2J 1\n")
