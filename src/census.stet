@@ -28,7 +28,6 @@ proof fn shared_frames_count_once(ledger: Ledger) {
     ledger.shared_frames.has(frame) == ledger.page_states().has(:merged(frame))
   } by {
     references_count_pages(ledger, frame)
-    count_range(ledger.page_states(), state => state == :merged(frame))
   }
 
   same_frames_same_number(ledger.shared_frames.ids(), ledger.page_states())
@@ -44,9 +43,7 @@ proof fn same_frames_same_number(kept: [FrameId], states: [PageState]) {
   claim kept.size == found.size()
 
   prove every state in found.keys() { kept_states.has(state) } by {
-    prove found.has(state)
     prove state is :merged(_) and states.has(state)
-    if state is :merged(frame) { prove kept.has(frame) }
   }
 
   // Neither list repeats itself, and each has all of the other's items.
