@@ -44,7 +44,7 @@ It stops with exit code 1 at the first line that's malformed or refused, since l
 
 ## The library
 
-The library is [src/ledger.stet](src/ledger.stet), with src/page_table.stet and src/frames.stet beneath it. A refused call fails with a `Refusal`. Backed pages aren't stored, so memory grows with the ballooned and merged pages, and not with a guest's size.
+The library is [src/ledger.stet](src/ledger.stet), with src/page_table.stet and src/frames.stet beneath it. src/census.stet defines what a visit to every page would find, for the claims. A refused call fails with a `Refusal`. Backed pages aren't stored, so memory grows with the ballooned and merged pages, and not with a guest's size.
 
 ```stet
 import ./ledger { Ledger, Page }
@@ -65,15 +65,21 @@ fn main() {
 
 For the library, after any sequence of calls:
 
-- The host frames in use equal the guests' backed pages plus the distinct shared frames.
-- A shared frame's reference count equals the number of pages that point at it. A frame is kept exactly as long as some page points at it.
+- The host frames in use equal the pages backed alone plus the distinct frames that merged pages point at, as a visit to every page of every guest would count them.
+- A shared frame's reference count equals the number of pages that such a visit would find pointing at it. A frame is kept exactly as long as some page points at it.
+- A new guest has exactly the pages that were asked for, and they're all backed.
 - A ballooned page holds no frame. Inflating frees one frame if the page was alone on it, and otherwise none. Deflating takes one.
 - No merge, write or balloon event changes any guest's page count. Each guest's backed, ballooned and merged counts are the numbers of its pages in those states, and the host's are their sums.
 - After a write, the page is backed. That costs a frame only if other pages stay on its old one.
 - After a merge, both pages are on one frame, chosen as in the table. A merge never costs a frame.
-- An event changes only the pages that it names, and a refused one changes nothing. It's refused only for the reasons above, or if the guests would have more than 2^56 pages in all.
-- No call panics, short of running out of memory.
+- An event changes only the pages that it names, and a refused one changes nothing. It's refused exactly when one of the reasons above applies, or the guests would have more than 2^56 pages in all, and its `Refusal` gives that reason and the guest or page at fault.
+- No call on a `Ledger` panics, short of running out of memory.
+
+The proofs stop at the library's calls. They take the caller's word for what happened, such as that two merged pages match, and they rely on the claims of Stet's own maps. None of these rules is left to a check at run time.
 
 ## What's only tested
 
-Which `Refusal` a refused call gives, and all of the command: reading the log, passing its events to the ledger, the printed text and the exit codes. The tests also compare the ledger with a model that keeps no counts, on random events.
+- **All of the command:** reading the log, passing its events to the ledger, and what it prints. On random logs, its whole output and its exit code are compared with those of a model that keeps no counts. The library is compared with that model too, with up to four guests that arrive at any point, and as many as five shared frames at once.
+- **Each exit code.** test/streams.sh tries the built program on a full disk, a closed pipe and a log that can't be read.
+- **The wording of refusals,** and that guests are listed in the order in which they were added.
+- **Size.** test/run.sh replays 70,000 events on two guests of 1 TiB each, and checks the totals. It doesn't measure time or memory.
