@@ -47,7 +47,7 @@ It stops with exit code 1 at the first line that's malformed or refused, since l
 The library is [src/ledger.stet](src/ledger.stet), with src/page_table.stet and src/frames.stet beneath it. src/census.stet defines what a visit to every page would find, for the claims. A refused call fails with a `Refusal`. Backed pages aren't stored, so memory grows with the ballooned and merged pages, and not with a guest's size.
 
 ```stet
-import ./ledger { Ledger, Page }
+import memory/ledger { Ledger, Page }
 
 fn main() {
   var book = Ledger.new()
