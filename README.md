@@ -14,7 +14,7 @@ An event on a guest or a page that doesn't exist is refused too. [NOTES.md](NOTE
 
 ## The command
 
-Build it with `stet release -o out/guest-ledger`. It reads the log that you name, or else standard input, and skips blank lines and those that begin with `#`. After each event it prints the totals of the host and of the guests that the event names, and at the end those of every guest.
+`stet release` builds it as out/guest-ledger, from src/guest-ledger. It reads the log that you name, or else standard input, and skips blank lines and those that begin with `#`. After each event it prints the totals of the host and of the guests that the event names, and at the end those of every guest.
 
 ```console
 $ printf 'guest web 4\nguest db 3\nmerge web 0 db 0\ninflate db 2\nwrite web 0\n' | out/guest-ledger
@@ -44,7 +44,7 @@ It stops with exit code 1 at the first line that's malformed or refused, since l
 
 ## The library
 
-The library is [src/ledger.stet](src/ledger.stet), with src/page_table.stet and src/frames.stet beneath it. src/census.stet defines what a visit to every page would find, for the claims. A refused call fails with a `Refusal`. Backed pages aren't stored, so memory grows with the ballooned and merged pages, and not with a guest's size.
+Add it to your project with `stet add DIR memory/ledger`, where DIR is this folder. Callers import [ledger.stet](ledger.stet), which has page_table.stet and frames.stet beneath it. census.stet defines what a visit to every page would find, for the claims. A refused call fails with a `Refusal`. Backed pages aren't stored, so memory grows with the ballooned and merged pages, and not with a guest's size.
 
 ```stet
 import memory/ledger { Ledger, Page }
@@ -82,4 +82,5 @@ The proofs stop at the library's calls. They take the caller's word for what hap
 - **All of the command:** reading the log, passing its events to the ledger, and what it prints. On random logs, its whole output and its exit code are compared with those of a model that keeps no counts. The library is compared with that model too, with up to four guests that arrive at any point, and as many as five shared frames at once.
 - **Each exit code.** test/streams.sh tries the built program on a full disk, a closed pipe and a log that can't be read.
 - **The wording of refusals,** and that guests are listed in the order in which they were added.
+- **Use from another project.** test/package.sh adds the library to one, runs the example above, and checks that a caller can't edit the counts or the frames.
 - **Size.** test/run.sh replays 70,000 events on two guests of 1 TiB each, and checks the totals. It doesn't measure time or memory.

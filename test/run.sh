@@ -2,6 +2,10 @@
 # Replays a large log through the built program, $PROGRAM, and checks its exit codes.
 set -eu
 
+folder=$(mktemp -d)
+trap 'rm -rf "$folder"' EXIT
+cd "$folder"
+
 # A multiple of 4, up to 4,000,000. It's small by default because a development build takes time
 # in proportion to its square, which an optimized build doesn't.
 pairs=${PAIRS:-40000}

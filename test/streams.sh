@@ -2,6 +2,10 @@
 # Checks how the built program, $PROGRAM, ends when it can't read its log or write its output.
 set -eu
 
+folder=$(mktemp -d)
+trap 'rm -rf "$folder"' EXIT
+cd "$folder"
+
 # Usage: expect_end CODE MESSAGE, after a run has left its exit code in `code` and its errors in
 # `err`.
 expect_end() {

@@ -9,7 +9,7 @@ pub type FrameId = Id<Frame>
 
 pub type SharedFrames { by_id: IdMap<Frame> = IdMap.new() }
 
-pub fn SharedFrames.new() -> SharedFrames {
+internal fn SharedFrames.new() -> SharedFrames {
   claim result.size() == 0
   claim every frame: FrameId { not result.has(frame) }
 
@@ -40,7 +40,7 @@ pub fn SharedFrames.references(self, frame: FrameId) -> Int {
 }
 
 // Adds a frame that has one reference.
-pub fn SharedFrames.add(edit self) -> FrameId {
+internal fn SharedFrames.add(edit self) -> FrameId {
   claim not (old self).has(result)
   claim every id: FrameId {
     @references(id) == (old self).references(id) + Int(id == result)
@@ -51,7 +51,7 @@ pub fn SharedFrames.add(edit self) -> FrameId {
   @by_id.add(Frame { references: 1 })
 }
 
-pub fn SharedFrames.retain(edit self, frame: FrameId) {
+internal fn SharedFrames.retain(edit self, frame: FrameId) {
   require @has(frame) and @references(frame) < Int.max_value()
   claim every id: FrameId {
     @references(id) == (old self).references(id) + Int(id == frame)
@@ -63,7 +63,7 @@ pub fn SharedFrames.retain(edit self, frame: FrameId) {
 }
 
 // Drops a reference, and frees the frame if that was its last.
-pub fn SharedFrames.release(edit self, frame: FrameId) {
+internal fn SharedFrames.release(edit self, frame: FrameId) {
   require @has(frame)
   claim every id: FrameId {
     @references(id) == (old self).references(id) - Int(id == frame)

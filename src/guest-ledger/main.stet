@@ -4,8 +4,8 @@
 // can't be read or output that can't be written.
 import cli
 import io
+import ledger { Ledger }
 import system
-import ./ledger { Ledger }
 import ./replay
 
 // Replays a log of guest memory events, and prints the totals after each one.

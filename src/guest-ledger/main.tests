@@ -1,7 +1,7 @@
 // These tests run the real main on a simulated machine.
+import ledger { PageCounts }
 import server/scenarios { CommandResult, run_command }
-import ./ledger { PageCounts }
-import ./model { Guest, Host, Spot, Step }
+import /model { Guest, Host, Spot, Step }
 
 fn with_tool(scene: fn()) {
   scenarios.run(main, autostart: false, files: [("web.log", "guest web 2\n")], scene)

@@ -1,7 +1,7 @@
 // Applies a log's events to a ledger, and reports the totals after each.
+import ledger { Ledger, PageCounts }
 import printf
 import ./events { Event }
-import ./ledger { Ledger, PageCounts }
 
 // Applies one line of the log, and returns its report, which is empty if the line has no event.
 pub fn step(edit book: Ledger, line_number: Int, line: [u8]) -> Text {

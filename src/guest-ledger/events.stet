@@ -1,5 +1,5 @@
 // The event log's format: one event on each line.
-import ./ledger { Page }
+import ledger { Page }
 
 pub type Event = guest(Text, Size) | inflate(Page) | deflate(Page) | merge(Page, Page) | write(Page)
 

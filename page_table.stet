@@ -21,7 +21,7 @@ pub spec fn PageCounts.includes(self, state: PageState) -> Bool {
   count > 0 and @backed + @ballooned + @merged == @total
 }
 
-pub fn PageCounts.move_page(edit self, from: PageState, to: PageState) {
+internal fn PageCounts.move_page(edit self, from: PageState, to: PageState) {
   proved require @includes(from)
   claim @total == old @total
   claim @backed == old @backed - Int(from is :backed) + Int(to is :backed)
@@ -66,7 +66,7 @@ fn state_in(exceptions: Exceptions, number: Int) -> PageState {
 }
 
 // Returns a table in which every page is backed.
-pub fn PageTable.new(page_count: Size) -> PageTable {
+internal fn PageTable.new(page_count: Size) -> PageTable {
   claim result.counts.total == page_count
   claim every number in 0..page_count { result.state(number) == :backed }
 
@@ -102,7 +102,7 @@ pub fn PageTable.pages_on(self, frame: FrameId) -> Int {
   Int(maps.count(@exceptions, state => state == :merged(frame)))
 }
 
-pub fn PageTable.set(edit self, number: Int, state: PageState) {
+internal fn PageTable.set(edit self, number: Int, state: PageState) {
   require 0 <= number < @counts.total
   spec previous = state_in(old @exceptions, number)
   claim @counts.total == old @counts.total

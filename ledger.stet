@@ -1,16 +1,21 @@
 // A ledger of every guest-physical page on one host, and of the host frames that they use.
 
+pub module
+
 part census
 
 must not panic
 
 import maps
-import ./frames { SharedFrames }
-import ./page_table { PageTable }
+import ./frames
+import ./page_table
 
+pub type Frame = frames.Frame
 pub type FrameId = frames.FrameId
+pub type SharedFrames = frames.SharedFrames
 pub type PageState = page_table.PageState
 pub type PageCounts = page_table.PageCounts
+pub type PageTable = page_table.PageTable
 
 // A guest's pages are numbered from 0.
 pub data Page { guest: Text, number: Int }
