@@ -143,6 +143,14 @@ test "a log may come from Windows, or lack its last line break" with scenarios {
   })
 }
 
+test "a comment can't hide the events after a carriage return" with scenarios {
+  stderr = "guest-ledger: line 1: expected LF or CR LF to end a line, but found CR alone\n"
+  with_tool(() => {
+    expect run_command("", input: "# Monday\rguest web 4\rinflate web 0\r")
+      == CommandResult { exit_code: 1, stderr }
+  })
+}
+
 test "the host can have exactly 2^56 pages, and the last of them can be used" with scenarios {
   log = "guest web 72057594037927936\nmerge web 72057594037927935 web 0\n"
   pages = "pages=72057594037927936 backed=72057594037927934 ballooned=0 merged=2"
