@@ -151,6 +151,39 @@ test "a comment can't hide the events after a carriage return" with scenarios {
   })
 }
 
+type Line = event | comment | blank
+
+table LineEnd | text: Str {
+  lf          | "\n"
+  cr_lf       | "\r\n"
+  cr          | "\r"
+}
+
+test "a log is replayed in full or else refused, however its lines end" (
+  lines: List<(Line, LineEnd)>,
+) with scenarios {
+  var log = ""
+  for index, (line, end) in lines {
+    log.add(match line {
+      :event => "guest g{index} 1{end.text}"
+      :comment => "# guest g{index} 1{end.text}"
+      :blank => end.text
+    })
+  }
+
+  // Each event costs one frame, so the last total shows how many were replayed.
+  event_count = lines.count(((line, _)) => line is :event)
+  with_tool(() => {
+    ran = run_command("", input: log)
+    if ran.exit_code == 0 {
+      expect ran.stdout.ends_with(" frames_in_use={event_count}\n")
+    } else {
+      expect lines.any(((_, end)) => end is :cr)
+      expect ran.exit_code == 1 and not ran.stdout.contains("end of log")
+    }
+  })
+}
+
 test "the host can have exactly 2^56 pages, and the last of them can be used" with scenarios {
   log = "guest web 72057594037927936\nmerge web 72057594037927935 web 0\n"
   pages = "pages=72057594037927936 backed=72057594037927934 ballooned=0 merged=2"
