@@ -5,6 +5,7 @@ pub type Event = guest(Text, Size) | inflate(Page) | deflate(Page) | merge(Page,
 
 pub type Malformed =
   | not_utf8
+  | lone_cr
   | unknown_event(Text)
   | wrong_operands(Text)  // holds the right form
   | bad_number(Text)
@@ -13,6 +14,7 @@ pub Malformed is Shown {
   fn text(self) -> Text {
     match self {
       :not_utf8 => "the line isn't UTF-8"
+      :lone_cr => "expected LF or CR LF to end a line, but found CR alone"
       :unknown_event(word) => "expected guest, inflate, deflate, merge or write, but found {word}"
       :wrong_operands(form) => "expected {form}"
       :bad_number(word) => "expected a whole number from 0 to 2^56, but found {word}"
@@ -22,6 +24,8 @@ pub Malformed is Shown {
 
 // Returns none for a blank line or a comment.
 pub fn parse(line: [u8]) -> Event? fails Malformed {
+  // What follows a CR looks like a line of its own, but a comment would swallow it.
+  if line.trim().has('\r') { fail :lone_cr }
   if line.trim_start().starts_with("#") { return none }
   text = line.utf8() else fail :not_utf8
 

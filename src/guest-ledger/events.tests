@@ -23,6 +23,12 @@ test "a comment takes a whole line, and needn't be UTF-8" {
   expect parse(['#', 0xff]) is none
 }
 
+test "a CR is refused between two words, and is just a space at either end of a line" {
+  expect parse(each("# why\rwrite web 1", "write web 1\r# why", "write\rweb 1")) fails :lone_cr
+  expect parse(each("\rwrite web 1", "write web 1\r")) == :write(web(1))
+  expect parse(each("\r", "# why\r")) is none
+}
+
 test "each event takes exactly its own operands" {
   verb = each("inflate", "deflate", "write")
   expect parse("{verb}{each("", " web", " web 1 2")}") fails :wrong_operands("{verb} GUEST PAGE")
