@@ -30,12 +30,12 @@ for size in short long; do
   { cat "$size.log"; echo 'write db 0'; } > "$size-refused.log"
 done
 
-for log in short.log long.log short-refused.log long-refused.log; do
-  run "$log" 1< /dev/null  # open only for reading
+for argument in short.log long.log short-refused.log long-refused.log --help -h; do
+  run "$argument" 1< /dev/null  # open only for reading
   expect_end 2 'guest-ledger: "standard output": the system reported an error'
 
   if [ -c /dev/full ]; then
-    run "$log" > /dev/full
+    run "$argument" > /dev/full
     expect_end 2 'guest-ledger: "standard output": the disk is full'
   fi
 done
