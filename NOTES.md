@@ -23,4 +23,3 @@
 - In the library, a guest's name is any text, and case matters. In a log it's one word, and control characters in it are replaced when it's printed.
 - A log's lines end with LF or CR LF. A CR in the middle of a line is refused, even in a comment, since it could hide an event.
 - Numbers in a log are plain decimal digits. A comment takes a whole line.
-- If the text of `--help` can't be written, the command exits with 101, which is Stet's own code for lost output.

@@ -40,7 +40,7 @@ end of log
   host: pages=7 backed=5 ballooned=1 merged=1 shared_frames=1 frames_in_use=6
 ```
 
-It stops with exit code 1 at the first line that's malformed or refused, since later totals couldn't be trusted. It exits with 2 for a wrong option, or if it can't read the log or write the totals, even those before a bad line. If the reader of a pipe stops early, as `head` does, it ends quietly with 141.
+It stops with exit code 1 at the first line that's malformed or refused, since later totals couldn't be trusted. It exits with 2 for a wrong option, or if it can't read the log or write its output, even the totals before a bad line. If the reader of a pipe stops early, as `head` does, it ends quietly with 141.
 
 ## The library
 

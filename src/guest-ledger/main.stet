@@ -39,10 +39,21 @@ fn replay_log(input: Path?) {
   if bad_line is some(bad) { fail bad }
 }
 
+fn run() {
+  // The help is printed here, since `cli` would exit with 101 if it couldn't write it.
+  options = cli.read<Options>("guest-ledger", prints_help: false) catch e {
+    if e.reason is not :help { fail e }
+    io.with_stdout(add => for line in e.help { add("{line}\n") })
+    return
+  }
+
+  replay_log(options.log?.path())
+}
+
 fn main() -> u8 {
-  options = cli.read<Options>("guest-ledger") catch e { return cli.report(e) }
-  replay_log(options.log?.path()) catch e {
+  run() catch e {
     return match e {
+      cli.Error(error) => cli.report(error)
       BadLine(bad) =>
         io.report(1, "guest-ledger: line {bad.number}: {system.unquoted_line(bad.reason)}")
       io.Error(error) => io.report(2, "guest-ledger: {error}")
