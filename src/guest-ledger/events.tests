@@ -13,6 +13,14 @@ test "an event shows as the line that it came from" {
   expect parse(line) is some(event) and "{event}" == line
 }
 
+test "every number reaches its event unchanged, however large" (a: Size, b: Size) {
+  expect parse("guest web {a}") == :guest("web", a)
+  expect parse("inflate web {a}") == :inflate(web(a))
+  expect parse("deflate web {a}") == :deflate(web(a))
+  expect parse("write web {a}") == :write(web(a))
+  expect parse("merge web {a} web {b}") == :merge(web(a), web(b))
+}
+
 test "blank lines and comments hold no event" {
   expect parse(each("", " \t", "#", "  # guest web 4")) is none
 }
