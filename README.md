@@ -67,7 +67,7 @@ For the library, after any sequence of calls:
 
 - The host frames in use equal the pages backed alone plus the distinct frames that merged pages point at, as a visit to every page of every guest would count them.
 - A shared frame's reference count equals the number of pages that such a visit would find pointing at it. A frame is kept exactly as long as some page points at it.
-- A new guest has exactly the pages that were asked for, and they're all backed.
+- A new guest has exactly the pages that were asked for, and they're all backed. The ledger lists its guests in the order in which they were added.
 - A ballooned page holds no frame. Inflating frees one frame if the page was alone on it, and otherwise none. Deflating takes one.
 - No merge, write or balloon event changes any guest's page count. Each guest's backed, ballooned and merged counts are the numbers of its pages in those states, and the host's are their sums.
 - After a write, the page is backed. That costs a frame only if other pages stay on its old one.
@@ -81,6 +81,6 @@ The proofs stop at the library's calls. They take the caller's word for what hap
 
 - **All of the command:** reading the log, passing its events to the ledger, and what it prints. On random logs, its whole output and its exit code are compared with those of a model that keeps no counts. The library is compared with that model too, with up to four guests that arrive at any point, and as many as five shared frames at once.
 - **Each exit code.** test/streams.sh tries the built program on a full disk, a closed pipe and a log that can't be read.
-- **The wording of refusals,** and that guests are listed in the order in which they were added.
+- **The wording of refusals,** and that a freed frame's id is never given to another.
 - **Use from another project.** test/package.sh adds the library to one, runs the example above, and checks that a caller can't edit the counts or the frames.
 - **Size.** test/run.sh replays 70,000 events on two guests of 1 TiB each, and checks the totals. It doesn't measure time or memory.

@@ -144,6 +144,7 @@ pub fn Ledger.add_guest(edit self, name: Text, page_count: Size) fails Refusal {
     other == name or identical(@guests.get(other), (old @guests).get(other))
   }
 
+  claim if succeeds { @guests.keys() == (old @guests).keys() + [name] }
   claim if succeeds { @frames_in_use() == (old self).frames_in_use() + page_count }
 
   if @guests.has(name) { fail :guest_exists(name) }
@@ -159,6 +160,7 @@ pub fn Ledger.inflate(edit self, page: Page) fails Refusal {
   claim if fails { identical(self, old self) } else { @state(page) == :ballooned }
   claim every other: Page { other == page or @state(other) == (old self).state(other) }
   claim same_page_counts(self, old self)
+  claim @guests.keys() == (old @guests).keys()
   claim if succeeds {
     @frames_in_use() == (old self).frames_in_use() - Int((old self).is_alone(page))
   }
@@ -177,6 +179,7 @@ pub fn Ledger.deflate(edit self, page: Page) fails Refusal {
   claim if fails { identical(self, old self) } else { @state(page) == :backed }
   claim every other: Page { other == page or @state(other) == (old self).state(other) }
   claim same_page_counts(self, old self)
+  claim @guests.keys() == (old @guests).keys()
   claim if succeeds { @frames_in_use() == (old self).frames_in_use() + 1 }
 
   if @existing_state(page) is not :ballooned { fail :not_ballooned(page) }
@@ -205,6 +208,7 @@ pub fn Ledger.merge(edit self, first: Page, second: Page) fails Refusal {
   }
 
   claim same_page_counts(self, old self)
+  claim @guests.keys() == (old @guests).keys()
 
   // One page stays on its frame, and the other's frame is freed if nothing else is on it.
   spec first_moves =
@@ -245,6 +249,7 @@ pub fn Ledger.write(edit self, page: Page) fails Refusal {
   claim if fails { identical(self, old self) } else { @state(page) == :backed }
   claim every other: Page { other == page or @state(other) == (old self).state(other) }
   claim same_page_counts(self, old self)
+  claim @guests.keys() == (old @guests).keys()
 
   // The copy costs a frame only if other pages stay behind on the old one.
   claim if succeeds {
@@ -272,6 +277,7 @@ fn Ledger.share(edit self, page: Page) -> FrameId {
   claim @state(page) == :merged(result)
   claim every other: Page { other == page or @state(other) == (old self).state(other) }
   claim same_page_counts(self, old self)
+  claim @guests.keys() == (old @guests).keys()
   claim not (old @shared_frames).has(result) and @shared_frames.has(result)
   claim @frames_in_use() == (old self).frames_in_use()
 
@@ -289,6 +295,7 @@ fn Ledger.set_state(edit self, page: Page, state: PageState) {
   claim @state(page) == state
   claim every other: Page { other == page or @state(other) == (old self).state(other) }
   claim same_page_counts(self, old self)
+  claim @guests.keys() == (old @guests).keys()
   claim @frames_in_use()
     == (old self).frames_in_use()
       + if (old self).state(page) == state {
