@@ -4,7 +4,11 @@
 - **Which totals does a write preserve?** A private copy needs a frame, so the host's frames in use can't stay the same. We take it to mean the page totals: every guest keeps its page count, and the host's frames rise by one, or by none if the writer was the last page on its shared frame.
 - **Is a frame with one page left still shared?** The spec frees a frame only when it has no pages, so we say yes. The page counts as merged, and the frame counts once, until the page is written, ballooned or merged elsewhere.
 - **What if both pages of a merge are already on different shared frames?** Only the second page moves, onto the first one's frame. Moving the other pages of its old frame too would report a saving that the host may not have made.
-- **Which guest pays for a shared frame?** None of them. It's charged once, to the host. A guest's report gives its backed pages, which it alone costs, and its merged pages.
+- **Which guest pays for a shared frame?** None of them. It's charged once, to the host. A guest's report gives its backed pages, which it alone costs, and its merged pages. So a guest whose merged pages are all alone on their frames shows `backed=0`, though only it uses them. The alternative is to count such a page as backed again.
+- **Could a log be cut off in the middle of a line?** We accept a last line that has no line break, as hand-written logs often lack one. So if the writer died after `guest web 40` of `guest web 4096`, the totals are wrong and the exit code is 0. The alternative is to refuse such a line.
+- **Should a line's length be limited?** It isn't. A wrong file with no line breaks, such as a memory image, takes up to nine times its size in memory, and the error can quote all of it. A limit would also limit guests' names.
+- **Should a guest's name be restricted in a log?** It isn't, so two names that differ only in control or invisible characters are two guests that look the same in the report. The alternative is to refuse such names.
+- **Should the ledger give memory back when pages become backed again?** It doesn't. After 40 guests each ballooned and deflated 100,000 pages in turn, the command had used 190 MB. Shrinking a guest's table would save that, but make some events slow.
 
 ## Rules that must always hold
 1. The host frames in use equal the pages backed alone plus the distinct shared frames, so a shared frame is charged once.

@@ -44,7 +44,7 @@ It stops with exit code 1 at the first line that's malformed or refused, since l
 
 ## The library
 
-Add it to your project with `stet add DIR memory/ledger`, where DIR is this folder. Callers import [ledger.stet](ledger.stet), which has page_table.stet and frames.stet beneath it. census.stet defines what a visit to every page would find, for the claims. A refused call fails with a `Refusal`. Backed pages aren't stored, so memory grows with the ballooned and merged pages, and not with a guest's size.
+Add it to your project with `stet add DIR memory/ledger`, where DIR is this folder. Callers import [ledger.stet](ledger.stet), which has page_table.stet and frames.stet beneath it. census.stet defines what a visit to every page would find, for the claims. A refused call fails with a `Refusal`. Backed pages aren't stored, so a new guest costs the same memory whatever its size. Each ballooned or merged page takes about 30 to 50 bytes, and a guest keeps room for the most that it has ever had at once.
 
 ```stet
 import memory/ledger { Ledger, Page }
@@ -73,7 +73,7 @@ For the library, after any sequence of calls:
 - After a write, the page is backed. That costs a frame only if other pages stay on its old one.
 - After a merge, both pages are on one frame, chosen as in the table. A merge never costs a frame.
 - An event changes only the pages that it names, and a refused one changes nothing. It's refused exactly when one of the reasons above applies, or the guests would have more than 2^56 pages in all, and its `Refusal` gives that reason and the guest or page at fault.
-- No call on a `Ledger` panics, short of running out of memory.
+- None of `Ledger`'s methods panics, short of running out of memory. The caller's own code still can, if it passes `add_guest` a page count outside 0 to 2^56, or reads `guests[name]` for a name that isn't there. Use `Size.of` and `guests.get` for values from outside.
 
 The proofs stop at the library's calls. They take the caller's word for what happened, such as that two merged pages match, and they rely on the claims of Stet's own maps. None of these rules is left to a check at run time.
 
